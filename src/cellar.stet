@@ -1,0 +1,33 @@
+// The tank lots that a blend is drawn from, and the units that they're measured in.
+import unicode
+
+pub type Liters = Int where it >= 0
+
+// A percentage with two places. Its `units` count hundredths of a percent.
+pub type Percentage = Decimal(2)
+pub type Percent = Percentage where 0 <= it <= 100
+
+// 100%, in a Percent's units.
+pub const whole = 10_000
+
+// The name of a varietal or a region. People type these, so they're compared by `key`, which
+// ignores case, spaces at the ends, and how an accent was encoded.
+pub type Name { pub readonly text: Text, pub readonly key: Text }
+
+pub fn Name.new(text: Str) -> Name { Name { text, key: unicode.name_key(text) } }
+
+pub type Year = Int where it >= 1
+
+// The wine in one tank. What's mixed or unknown is none, and supports no label claim.
+pub data Lot {
+  available: Liters,
+  varietal: Name? = none,
+  vintage: Year? = none,
+  region: Name? = none,
+}
+
+// The lots, by name.
+pub type Cellar = Map<Text, Lot>
+
+expect Name("Mourvèdre").key == Name(" MOURVE\u{300}DRE ").key
+expect Name("Pinot Noir").key != Name("Pinot Gris").key
