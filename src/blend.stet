@@ -1,4 +1,6 @@
 // Scales a bench trial to a production blend, in whole liters.
+must only panic explicitly
+
 import maps
 import ./cellar { Cellar, Liters, Lot, Percent, whole }
 
@@ -16,6 +18,8 @@ pub type Blend {
   pub readonly draws: Map<Text, Draw>,
   pub readonly remainder: Liters,
 }
+  claim maps.sum(@draws, draw => draw.liters) == @volume
+  claim every _, draw in @draws { draw.liters <= draw.lot.available }
 
 pub data Shortage { lot: Text, needed: Liters, available: Liters }
 
@@ -25,8 +29,45 @@ pub type Refusal =
   | unknown_lot(Text)
   | not_enough_wine(List<Shortage>)  // every tank that's short, in the trial's order
 
+spec fn floor_share(share: Percent, volume: Int) -> Int { volume * share.units / 10_000 }
+
+spec fn left_over(shares: Map<Text, Percent>, volume: Int) -> Int {
+  volume - shares.values().sum(share => floor_share(share, volume))
+}
+
+// What a lot of the trial owes to the blend.
+spec fn owed(trial: Trial, volume: Int, name: Text, share: Percent) -> Int {
+  floor_share(share, volume)
+    + if name == trial.remainder_lot { left_over(trial.shares, volume) } else { 0 }
+}
+
+spec fn can_be_made(cellar: Cellar, trial: Trial, volume: Int) -> Bool {
+  trial.shares.values().sum(share => share.units) == 10_000
+    and trial.shares.has(trial.remainder_lot)
+    and every name, share in trial.shares {
+      cellar.get(name) is some(lot) and owed(trial, volume, name, share) <= lot.available
+    }
+}
+
+// There's a draw for each lot of the trial and for no other, of what that lot owes.
+spec fn follows_trial(draws: Map<Text, Draw>, cellar: Cellar, trial: Trial, volume: Int) -> Bool {
+  (every name, _ in trial.shares { draws.has(name) }) and every name, draw in draws {
+    cellar.get(name) == draw.lot
+      and trial.shares.get(name) is some(share)
+      and draw.liters == owed(trial, volume, name, share)
+  }
+}
+
 // Works out how much to draw from each lot to make `volume` liters of the trial.
 pub fn scale(cellar: Cellar, trial: Trial, volume: Volume) -> Blend fails Refusal {
+  claim succeeds == can_be_made(cellar, trial, volume)
+  claim if succeeds { result.volume == volume }
+  claim if succeeds { result.remainder == left_over(trial.shares, volume) }
+  claim if succeeds { follows_trial(result.draws, cellar, trial, volume) }
+
+  // Rounding never moves as much as a liter for each lot.
+  claim if succeeds { result.remainder < trial.shares.size }
+
   total = maps.sum(trial.shares, share => share.units)
   if total != whole { fail :wrong_total(total) }
   if not trial.shares.has(trial.remainder_lot) {
@@ -34,28 +75,118 @@ pub fn scale(cellar: Cellar, trial: Trial, volume: Volume) -> Blend fails Refusa
   }
 
   remainder = rounding_remainder(trial.shares, volume)
+  draws = plan_draws(cellar, trial, volume, remainder)
+  shortages = find_shortages(draws)
+  if not shortages.is_empty() { fail :not_enough_wine(shortages) }
+  Blend { volume, draws, remainder }
+}
+
+// The draws depend on the trial and the volume alone. The order in which the trial lists its lots
+// makes no difference, and nor does anything in the cellar.
+pub proof fn draws_are_repeatable(
+  cellar: Cellar,
+  trial: Trial,
+  other_cellar: Cellar,
+  same_trial: Trial,
+  volume: Volume,
+) {
+  require trial == same_trial
+  require can_be_made(cellar, trial, volume), can_be_made(other_cellar, same_trial, volume)
+
+  spec first = scale(cellar, trial, volume)
+  spec second = scale(other_cellar, same_trial, volume)
+  claim every name: Text {
+    first.draws.get(name)?.liters == second.draws.get(name)?.liters
+  }
+
+  permutation_of_equal_maps(trial.shares, same_trial.shares)
+  permutation_sum(
+    trial.shares.values(),
+    same_trial.shares.values(),
+    share => floor_share(share, volume),
+  )
+  prove left_over(trial.shares, volume) == left_over(same_trial.shares, volume)
+  prove every name: Text { trial.shares.get(name) == same_trial.shares.get(name) }
+  prove follows_trial(first.draws, cellar, trial, volume)
+  prove follows_trial(second.draws, other_cellar, same_trial, volume)
+  prove every name: Text { first.draws.has(name) == second.draws.has(name) }
+}
+
+// The draws that the trial calls for, whether or not the tanks hold that much.
+fn plan_draws(cellar: Cellar, trial: Trial, volume: Volume, remainder: Liters) -> Map<Text, Draw>
+    fails Refusal {
+  proved require trial.shares.has(trial.remainder_lot), remainder == left_over(trial.shares, volume)
+  proved require every _, share in trial.shares { floor_share(share, volume) + remainder <= volume }
+  claim succeeds == every name, _ in trial.shares { cellar.has(name) }
+  claim if succeeds { follows_trial(result, cellar, trial, volume) }
+  claim if succeeds { maps.sum(result, draw => draw.liters) == volume }
+
   var draws = Map<Text, Draw>()
   for name, share in trial.shares {
+    invariant every done, _ in draws { not _rest.has(done) }
+    invariant maps.sum(draws, draw => draw.liters)
+        + _rest.entry_list().sum(entry => floor_share(entry.value, volume))
+        + (if _rest.has(trial.remainder_lot) { remainder } else { 0 })
+      == volume
+
+    prove floor_share(share, volume) + remainder <= volume
+    prove not draws.has(name)
     lot = cellar.get(name) else fail :unknown_lot(name)
     extra = if name == trial.remainder_lot { remainder } else { 0 }
     draws[name] = Draw { lot, liters: rounded_down(share, volume) + extra }
   }
 
-  shortages = draws.filter_map((name, draw) => shortage(name, draw))
-  if not shortages.is_empty() { fail :not_enough_wine(shortages) }
-  Blend { volume, draws, remainder }
+  draws
+}
+
+fn find_shortages(draws: Map<Text, Draw>) -> List<Shortage> {
+  claim result.is_empty() == every _, draw in draws { draw.liters <= draw.lot.available }
+
+  var shortages = List<Shortage>()
+  for name, draw in draws {
+    if draw.liters > draw.lot.available {
+      shortages.push(Shortage { lot: name, needed: draw.liters, available: draw.lot.available })
+    }
+  }
+
+  shortages
 }
 
 fn rounded_down(share: Percent, volume: Volume) -> Liters {
+  claim result == floor_share(share, volume)
+
   Int(i128(volume) * share.units / whole)
 }
 
 // The liters that are left over when every share is rounded down.
 fn rounding_remainder(shares: Map<Text, Percent>, volume: Volume) -> Liters {
+  proved require maps.sum(shares, share => share.units) == whole
+  claim result == left_over(shares, volume)
+  claim result < shares.size
+  claim every _, share in shares { floor_share(share, volume) + result <= volume }
+
+  proof floors_fall_just_short(shares.values(), volume)
+  prove maps.sum(shares, share => share.units) == shares.values().sum(share => share.units)
+  prove maps.sum(shares, share => floor_share(share, volume))
+    == shares.values().sum(share => floor_share(share, volume))
+  prove 0 <= left_over(shares, volume) < shares.size
+  proof sum_same(
+    shares.entry_list(),
+    entry => rounded_down(entry.value, volume),
+    entry => floor_share(entry.value, volume),
+  )
+  prove maps.sum(shares, share => rounded_down(share, volume))
+    == maps.sum(shares, share => floor_share(share, volume))
   Int(volume - maps.sum(shares, share => rounded_down(share, volume)))
 }
 
-fn shortage(name: Str, draw: Draw) -> Shortage? {
-  if draw.liters <= draw.lot.available { return none }
-  Shortage { lot: name, needed: draw.liters, available: draw.lot.available }
+// Rounding down loses less than a liter from each share, and never adds any.
+proof fn floors_fall_just_short(shares: [Percent], volume: Int) {
+  require volume >= 0
+
+  spec lost = volume * shares.sum(share => share.units)
+    - 10_000 * shares.sum(share => floor_share(share, volume))
+  claim 0 <= lost <= 9_999 * shares.size
+
+  if not shares.is_empty() { floors_fall_just_short(shares[..shares.size - 1], volume) }
 }
