@@ -1,0 +1,98 @@
+// Checks what the label of a blend may claim.
+must only panic explicitly
+
+import maps
+import ./blend { Blend, Volume }
+import ./cellar { Liters, Lot, Name, Percent, Percentage, Year, whole }
+
+// Zero is ruled out, since it would let a label name a wine that isn't in the bottle.
+pub type Threshold = Percentage where 0 < it <= 100
+
+// One jurisdiction's minimum share of matching wine, for each kind of claim.
+pub data Thresholds { varietal: Threshold, vintage: Threshold, region: Threshold }
+
+pub type LabelClaim = varietal(Name) | vintage(Year) | region(Name)
+
+pub data Verdict {
+  label_claim: LabelClaim,
+  passes: Bool,
+  threshold: Threshold,
+  matching: Liters,  // the wine in the blend that supports the claim
+  needed: Liters,    // the fewest whole liters that meet the threshold
+  margin: Int,       // the liters to spare, which is negative if the claim fails
+}
+
+spec fn is_described_by(lot: Lot, label_claim: LabelClaim) -> Bool {
+  match label_claim {
+    :varietal(name) => lot.varietal is some(own) and own.key == name.key
+    :vintage(year) => lot.vintage is some(own) and own == year
+    :region(name) => lot.region is some(own) and own.key == name.key
+  }
+}
+
+spec fn described_liters(blend: Blend, label_claim: LabelClaim) -> Int {
+  blend.draws.values()
+    .sum(draw => if is_described_by(draw.lot, label_claim) { draw.liters } else { 0 })
+}
+
+spec fn reaches(liters: Int, volume: Int, threshold: Threshold) -> Bool {
+  liters * 10_000 >= volume * threshold.units
+}
+
+// Judges one claim by the liters that are really drawn, and not by the trial's percentages.
+pub fn judge(blend: Blend, label_claim: LabelClaim, thresholds: Thresholds) -> Verdict {
+  claim result.label_claim == label_claim
+  claim result.threshold == match label_claim {
+    :varietal(_) => thresholds.varietal
+    :vintage(_) => thresholds.vintage
+    :region(_) => thresholds.region
+  }
+
+  claim result.matching == described_liters(blend, label_claim)
+  claim result.passes == reaches(result.matching, blend.volume, result.threshold)
+  claim reaches(result.needed, blend.volume, result.threshold)
+  claim not reaches(result.needed - 1, blend.volume, result.threshold)
+  claim result.margin == result.matching - result.needed
+
+  // The margin never contradicts the verdict, and a label never names a wine that isn't there.
+  claim result.passes == (result.margin >= 0)
+  claim if result.passes { result.matching > 0 }
+
+  threshold = thresholds.for_claim(label_claim)
+  matching = matching_liters(blend, label_claim)
+  needed = liters_needed(blend.volume, threshold)
+  passes = meets(matching, blend.volume, threshold)
+  Verdict { label_claim, passes, threshold, matching, needed, margin: matching - needed }
+}
+
+fn Thresholds.for_claim(self, label_claim: LabelClaim) -> Threshold {
+  match label_claim {
+    :varietal(_) => @varietal
+    :vintage(_) => @vintage
+    :region(_) => @region
+  }
+}
+
+fn supports(lot: Lot, label_claim: LabelClaim) -> Bool {
+  match label_claim {
+    :varietal(name) => lot.varietal?.key == name.key
+    :vintage(year) => lot.vintage == year
+    :region(name) => lot.region?.key == name.key
+  }
+}
+
+fn matching_liters(blend: Blend, label_claim: LabelClaim) -> Liters {
+  claim result == described_liters(blend, label_claim)
+  claim result <= blend.volume
+
+  Int(maps.sum(blend.draws, draw => if supports(draw.lot, label_claim) { draw.liters } else { 0 }))
+}
+
+// Compares by multiplying, so that no rounding can tip a verdict.
+fn meets(matching: Liters, volume: Volume, threshold: Threshold) -> Bool {
+  i128(matching) * whole >= i128(volume) * threshold.units
+}
+
+fn liters_needed(volume: Volume, threshold: Threshold) -> Liters {
+  Int((i128(volume) * threshold.units + whole - 1) / whole)
+}
