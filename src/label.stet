@@ -65,6 +65,21 @@ pub fn judge(blend: Blend, label_claim: LabelClaim, thresholds: Thresholds) -> V
   Verdict { label_claim, passes, threshold, matching, needed, margin: matching - needed }
 }
 
+// Judges each varietal, then each vintage, then each region that the blend's lots have. Each comes
+// once, spelled as its first lot spells it.
+pub fn judge_all(blend: Blend, thresholds: Thresholds) -> List<Verdict> {
+  var varietals = Map<Text, Name>(), vintages = Set<Year>(), regions = Map<Text, Name>()
+  for _, draw in blend.draws {
+    if draw.lot.varietal is some(name) { _ = varietals.get_or_insert(name.key, name) }
+    if draw.lot.vintage is some(year) { vintages.add(year) }
+    if draw.lot.region is some(name) { _ = regions.get_or_insert(name.key, name) }
+  }
+
+  varietals.map((_, name) => judge(blend, :varietal(name), thresholds))
+    + vintages.map(year => judge(blend, :vintage(year), thresholds))
+    + regions.map((_, name) => judge(blend, :region(name), thresholds))
+}
+
 fn Thresholds.for_claim(self, label_claim: LabelClaim) -> Threshold {
   match label_claim {
     :varietal(_) => @varietal

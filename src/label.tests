@@ -54,3 +54,21 @@ test "the largest blend is judged exactly" {
   expect outcome(blend_of(Int.max_value(), [("A", 25), ("B", 75)]), :varietal(Name("Syrah")))
     == (false, -1)
 }
+
+test "every varietal, vintage and region in the blend is judged once" {
+  blend = blend_of(100, [("B", 40), ("unknown", 5), ("C", 50), ("A", 5)])
+  expect judge_all(blend, limits).map(verdict => (verdict.label_claim, verdict.margin)) == [
+    (:varietal(Name("Syrah")), 15),
+    (:varietal(Name("Merlot")), -70),
+    (:vintage(2024), -5),
+    (:vintage(2023), -90),
+    (:region(Name("Napa")), -45),
+    (:region(Name("sonoma")), -30),
+  ]
+}
+
+test "lots that aren't in the blend suggest no claims" {
+  expect judge_all(blend_of(100, [("A", 0), ("unknown", 100)]), limits)
+      .map(verdict => verdict.label_claim)
+    == [:varietal(Name("Merlot")), :vintage(2023), :region(Name("Sonoma"))]
+}
