@@ -1,0 +1,74 @@
+fn lots(rows: Str) -> Cellar { read_cellar("lot,liters,varietal,vintage,region\n{rows}") }
+
+fn jurisdictions(rows: Str) -> Map<Text, Thresholds> {
+  read_jurisdictions("jurisdiction,varietal,vintage,region\n{rows}")
+}
+
+test "lots are read, and a blank or NV means none" {
+  expect lots("T1, 500, Merlot, 2023, Napa\nT2,0,,nv, \nT3,7,,,")
+      .entry_list()
+      .map(entry => (entry.key, entry.value))
+    == [
+      ("T1", Lot { available: 500, varietal: Name("Merlot"), vintage: 2023, region: Name("Napa") }),
+      ("T2", Lot { available: 0 }),
+      ("T3", Lot { available: 7 }),
+    ]
+}
+
+test "a spreadsheet's export is read as it is" {
+  cellar = read_cellar(
+    "\u{feff}Region;Notes;Lot;Vintage;Varietal;Liters\r\n;\"oak; new\";T1;2022;;40\r\n;;;;;\r\n"
+  )
+  expect cellar.keys() == ["T1"]
+  expect cellar["T1"] == Lot { available: 40, vintage: 2022 }
+}
+
+test "a bad lot is refused, with its line" {
+  expect lots("T1,5,,,\n\nT1,6,,,") fails Problem { line: 4, message: "lot T1 is listed twice" }
+  expect lots(",5,,,") fails Problem { line: 2, message: "the lot has no name" }
+  expect lots("T1,5,,{each("old", "0", "2021/22")},") fails Problem {
+    line: 2,
+    message: "the vintage must be a year, NV or blank",
+  }
+}
+
+test "a tank's liters are a whole number that isn't negative" {
+  expect lots(
+    "T1,{each("", "-1", "1.5", "\"1,200\"", "9223372036854775808")},,,"
+  ) fails csv.RecordError { column: "liters", line: 2, .. }
+}
+
+test "a missing column or a stray comma is refused" {
+  expect read_cellar("lot,liters,varietal,vintage\nT1,5,,") fails csv.RecordError {
+    column: "region",
+    ..,
+  }
+
+  expect lots("T1,1,200,,,") fails csv.ParseError { line: 2, kind: :wrong_cell_count }
+}
+
+test "each jurisdiction has its own thresholds" {
+  found = jurisdictions("North,75,95,85\nSouth,66.67,0.01,100")
+  expect found.keys() == ["North", "South"]
+  expect found.values() == [
+    Thresholds { varietal: 75, vintage: 95, region: 85 },
+    Thresholds { varietal: 66.67, vintage: 0.01, region: 100 },
+  ]
+}
+
+test "a threshold that's out of range or too fine is refused, and never rounded" {
+  expect jurisdictions("North,75,{each("", "0", "100.01", "66.667")},85") fails csv.RecordError {
+    column: "vintage",
+    line: 2,
+    ..,
+  }
+}
+
+test "a jurisdiction needs a name of its own" {
+  expect jurisdictions("US,1,1,1\nUS,2,2,2") fails Problem {
+    line: 3,
+    message: "jurisdiction US is listed twice",
+  }
+
+  expect jurisdictions(",1,1,1") fails Problem { line: 2, message: "the jurisdiction has no name" }
+}
