@@ -1,51 +1,74 @@
-// program [FILE]
-//
-// Reads the named file, or standard input if there's none, passes the bytes to the rules module,
-// and writes the result to standard output.
+// The command: reads the files, calls the library and prints its answer.
 must be proved
 must only panic explicitly
 
 import cli
 import io
 import system
-import ./rules
+import ./blend { Trial, Volume, scale }
+import ./cellar { Percent, Percentage }
+import ./report
+import ./sheets
 
-// Reads a file, and writes the result.
-data Options { file: cli.File? }
-
-Options is cli.Cli { file as "FILE" }
-
-// The ways that a run can fail. Each one holds the message for the user.
-type Failure = read_failed(Text) | write_failed(Text)
-
-// This keeps the whole input in memory. If it may be large, use the reader's `each_line` instead.
-fn read_input(file: cli.File?) -> List<u8> {
-  reader = if file is some(named) { io.reader(named.path()) } else { io.stdin() }
-  reader.read_all()
+// Scales a trial to a production blend, and says how much to draw from each lot.
+data Options {
+  lots: cli.File,   // CSV with the columns lot, liters, varietal, vintage and region
+  liters: Volume,   // how many whole liters to make
+  remainder: Text,  // the lot of the trial that takes the rounding remainder
+  shares: Shares,   // each lot's part of the trial, as in T1=62.5
 }
 
-// If you add commands that change saved data, have them all save through one function, and check
-// your rules about that data there (`stet doc PROVE-MORE.change`).
+Options is cli.Cli {
+  lots as "--lots FILE", remainder as "--remainder LOT", shares as "LOT=PERCENT"
+}
+
+type Shares = List<Text> where it.size > 0
+
+const refused: u8 = 1
+const bad_input: u8 = 2
+const output_lost: u8 = 3
+
+data Failure { exit_code: u8, messages: List<Text> }
+
+fn invalid(message: Str) -> Failure { Failure { exit_code: bad_input, messages: [message] } }
+
+fn read_trial(options: Options) -> Trial {
+  var shares = Map<Text, Percent>()
+  for argument in options.shares {
+    (name, some(number)) = argument.cut_last('=') else fail invalid("{argument} isn't LOT=PERCENT")
+    share = read_percent(number)
+      else fail invalid("{argument}: a percentage is from 0 to 100, with at most 2 decimal places")
+    if shares.has(name) { fail invalid("lot {name} is in the trial twice") }
+    shares[name] = share
+  }
+
+  Trial { shares, remainder_lot: options.remainder }
+}
+
+fn read_percent(text: Str) -> Percent? { Percent.of(try Percentage.read(text.trim_suffix("%"))) }
+
+fn read_text(path: Path) -> Text {
+  io.read_text(path) catch e { fail invalid(e.unquoted()) }
+}
+
 fn run(options: Options) {
-  input = read_input(options.file) catch e { fail Failure.read_failed("{e}") }
-  output = rules.process(input)
-  io.with_stdout(printer => printer(output)) catch e {
-    fail Failure.write_failed("the output is incomplete: {e.text()}")
+  trial = read_trial(options)
+  lots_text = read_text(options.lots.path())
+  cellar = sheets.read_cellar(lots_text) catch e { fail invalid("{options.lots}: {e}") }
+  blend = scale(cellar, trial, options.liters) catch refusal {
+    fail Failure { exit_code: refused, messages: report.refusal(refusal) }
+  }
+
+  io.write_stdout(report.draws(blend, trial)) catch e {
+    fail Failure { exit_code: output_lost, messages: ["the output is incomplete: {e}"] }
   }
 }
 
-// Prints the message on standard error, with any control characters escaped, and returns the code.
-fn report_error(exit_code: u8, message: Str) -> u8 {
-  io.report(exit_code, "program: {system.unquoted_line(message)}")
-}
-
 fn main() -> u8 {
-  options = cli.read<Options>("program") catch e { return cli.report(e) }
+  options = cli.read<Options>("blend") catch e { return cli.report(e) }
   run(options) catch failure {
-    return match failure {
-      :read_failed(message) => report_error(2, message)
-      :write_failed(message) => report_error(3, message)
-    }
+    for message in failure.messages { Log.line("blend: {system.unquoted_line(message)}") }
+    return failure.exit_code
   }
 
   0

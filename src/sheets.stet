@@ -7,7 +7,7 @@ import ./label { Threshold, Thresholds }
 pub data Problem { line: Int, message: Text }
 
 pub Problem is Shown {
-  fn text(self) -> Text { "line {@line}: {@message}" }
+  fn text(self) -> Text { "{@message}, on line {@line}" }
 }
 
 data LotRow { lot: Text, liters: Liters, varietal: Text, vintage: Text, region: Text }
