@@ -6,20 +6,25 @@ import cli
 import io
 import system
 import ./blend { Trial, Volume, scale }
-import ./cellar { Percent, Percentage }
+import ./cellar { Cellar, Percent, Percentage }
+import ./label
 import ./report
 import ./sheets
 
-// Scales a trial to a production blend, and says how much to draw from each lot.
+// Scales a trial to a production blend, and checks what its label may claim.
 data Options {
-  lots: cli.File,   // CSV with the columns lot, liters, varietal, vintage and region
-  liters: Volume,   // how many whole liters to make
-  remainder: Text,  // the lot of the trial that takes the rounding remainder
-  shares: Shares,   // each lot's part of the trial, as in T1=62.5
+  lots: cli.File,           // CSV with the columns lot, liters, varietal, vintage and region
+  jurisdictions: cli.File,  // CSV of minimum percentages: jurisdiction, varietal, vintage, region
+  liters: Volume,           // how many whole liters to make
+  remainder: Text,          // the lot of the trial that takes the rounding remainder
+  shares: Shares,           // each lot's part of the trial, as in T1=62.5
 }
 
 Options is cli.Cli {
-  lots as "--lots FILE", remainder as "--remainder LOT", shares as "LOT=PERCENT"
+  lots as "--lots FILE",
+  jurisdictions as "--jurisdictions FILE",
+  remainder as "--remainder LOT",
+  shares as "LOT=PERCENT"
 }
 
 type Shares = List<Text> where it.size > 0
@@ -51,15 +56,32 @@ fn read_text(path: Path) -> Text {
   io.read_text(path) catch e { fail invalid(e.unquoted()) }
 }
 
+fn load_cellar(file: cli.File) -> Cellar {
+  text = read_text(file.path())
+  sheets.read_cellar(text) catch e { fail invalid("{file}: {e}") }
+}
+
+fn load_jurisdictions(file: cli.File) -> Map<Text, label.Thresholds> {
+  text = read_text(file.path())
+  jurisdictions = sheets.read_jurisdictions(text) catch e { fail invalid("{file}: {e}") }
+  if jurisdictions.is_empty() { fail invalid("{file}: no jurisdiction is listed") }
+  jurisdictions
+}
+
 fn run(options: Options) {
   trial = read_trial(options)
-  lots_text = read_text(options.lots.path())
-  cellar = sheets.read_cellar(lots_text) catch e { fail invalid("{options.lots}: {e}") }
+  cellar = load_cellar(options.lots)
+  jurisdictions = load_jurisdictions(options.jurisdictions)
   blend = scale(cellar, trial, options.liters) catch refusal {
     fail Failure { exit_code: refused, messages: report.refusal(refusal) }
   }
 
-  io.write_stdout(report.draws(blend, trial)) catch e {
+  var output = report.draws(blend, trial)
+  for name, thresholds in jurisdictions {
+    output += "\n" + report.claims(name, blend, label.judge_all(blend, thresholds))
+  }
+
+  io.write_stdout(output) catch e {
     fail Failure { exit_code: output_lost, messages: ["the output is incomplete: {e}"] }
   }
 }

@@ -7,10 +7,18 @@ const lots_csv = """
   B,300,Merlot,2023,Napa
   """
 
-const files = "--lots lots.csv"
+const jurisdictions_header = "jurisdiction,varietal,vintage,region"
+const jurisdictions_csv = "{jurisdictions_header}\nHome,75,95,85\nExport,87.5,85,100"
+
+const files = "--lots lots.csv --jurisdictions places.csv"
 
 fn with_tool(scene: fn()) {
-  scenarios.run(main, autostart: false, files: [("lots.csv", lots_csv)], scene)
+  scenarios.run(
+    main,
+    autostart: false,
+    files: [("lots.csv", lots_csv), ("places.csv", jurisdictions_csv)],
+    scene,
+  )
 }
 
 fn make(liters: Int, trial: Str) -> CommandResult {
@@ -21,7 +29,7 @@ fn error(exit_code: u8, message: Str) -> CommandResult {
   CommandResult { exit_code, stderr: "blend: {message}\n" }
 }
 
-test "a blend is printed" with scenarios {
+test "the draws are printed, and then each jurisdiction's claims" with scenarios {
   with_tool(() => {
     expect make(1001, "A=87.5 B=12.5%") == CommandResult {
       stdout: """
@@ -29,6 +37,22 @@ test "a blend is printed" with scenarios {
         A      87.5%    876 L       1,124 L  includes the rounding remainder of 1 L
         B      12.5%    125 L         175 L
         Total   100%  1,001 L
+
+        Label claims in Home
+        Result  Claim             Share  Minimum  Matching  Needed  Margin
+        pass    varietal Syrah   87.51%      75%     876 L   751 L  +125 L
+        pass    region Napa        100%      85%   1,001 L   851 L  +150 L
+        FAIL    varietal Merlot  12.48%      75%     125 L   751 L  -626 L
+        FAIL    vintage 2024     87.51%      95%     876 L   951 L   -75 L
+        FAIL    vintage 2023     12.48%      95%     125 L   951 L  -826 L
+
+        Label claims in Export
+        Result  Claim             Share  Minimum  Matching   Needed  Margin
+        pass    varietal Syrah   87.51%    87.5%     876 L    876 L     0 L
+        pass    vintage 2024     87.51%      85%     876 L    851 L   +25 L
+        pass    region Napa        100%     100%   1,001 L  1,001 L     0 L
+        FAIL    varietal Merlot  12.48%    87.5%     125 L    876 L  -751 L
+        FAIL    vintage 2023     12.48%      85%     125 L    851 L  -726 L
 
         """,
     }
@@ -74,6 +98,23 @@ test "a bad file of lots is named, and exits with 2" with scenarios {
     expect make(10, "A=100") == error(2, "lots.csv: lot A is listed twice, on line 4")
     expect run_command("{files.replace("lots.csv", "gone")} --liters 1 --remainder A A=100")
       == error(2, "gone: no such file or folder")
+  })
+}
+
+test "a bad or empty file of jurisdictions is named, and exits with 2" with scenarios {
+  with_tool(() => {
+    write_file("places.csv", jurisdictions_header)
+    expect make(10, "A=100") == error(2, "places.csv: no jurisdiction is listed")
+    write_file("places.csv", "{jurisdictions_csv}\nHome,1,1,1")
+    expect make(10, "A=100") == error(2, "places.csv: jurisdiction Home is listed twice, on line 4")
+  })
+}
+
+test "a blend with nothing to claim says so" with scenarios {
+  with_tool(() => {
+    write_file("lots.csv", "{lots_csv.lines()[0]}\nA,10,,NV,")
+    expect make(10, "A=100").stdout
+      .ends_with("in Export\nNone: no lot has a varietal, a vintage or a region.\n")
   })
 }
 

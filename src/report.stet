@@ -1,7 +1,9 @@
 // Words the library's answers for a person.
+import printf
 import unicode
 import ./blend { Blend, Refusal, Trial }
-import ./cellar { Percentage }
+import ./cellar { Percentage, whole }
+import ./label { LabelClaim, Verdict }
 
 pub fn draws(blend: Blend, trial: Trial) -> Text {
   var rows: List<List<Text>> = [["Lot", "Trial", "Draw", "Left in tank"]]
@@ -15,6 +17,31 @@ pub fn draws(blend: Blend, trial: Trial) -> Text {
 
   rows.push(["Total", percent(100), liters(blend.volume)])
   unicode.format_table(rows, [:left, :right, :right, :right])
+}
+
+// Lists the claims that pass, and then those that fail.
+pub fn claims(jurisdiction: Str, blend: Blend, verdicts: [Verdict]) -> Text {
+  heading = "Label claims in {printf.replace_control_chars(jurisdiction)}\n"
+  if verdicts.is_empty() {
+    return heading + "None: no lot has a varietal, a vintage or a region.\n"
+  }
+
+  var rows: List<List<Text>> = [
+    ["Result", "Claim", "Share", "Minimum", "Matching", "Needed", "Margin"],
+  ]
+  for verdict in verdicts.sorted_by(verdict => not verdict.passes) {
+    rows.push([
+      if verdict.passes { "pass" } else { "FAIL" },
+      wording(verdict.label_claim),
+      percent(share_of(verdict.matching, blend)),
+      percent(verdict.threshold),
+      liters(verdict.matching),
+      liters(verdict.needed),
+      if verdict.margin > 0 { "+{liters(verdict.margin)}" } else { liters(verdict.margin) },
+    ])
+  }
+
+  heading + unicode.format_table(rows, [:left, :left, :right, :right, :right, :right, :right])
 }
 
 // Returns a line for each reason why the blend can't be made.
@@ -31,6 +58,22 @@ pub fn refusal(refusal: Refusal) -> List<Text> {
       short => "lot {short.lot} has {liters(short.available)}, but the blend needs {liters(short.needed)}"
     )
   }
+}
+
+fn wording(label_claim: LabelClaim) -> Text {
+  match label_claim {
+    :varietal(name) => "varietal {name.text}"
+    :vintage(year) => "vintage {year}"
+    :region(name) => "region {name.text}"
+  }
+}
+
+// Rounds down, so that a claim that fails never seems to reach its minimum.
+fn share_of(matching: Int, blend: Blend) -> Percentage {
+  Percentage.units(
+    whole.mul_div(matching, blend.volume, :down)
+      else panic("a part of a blend is at most the whole")
+  )
 }
 
 fn percent(share: Percentage) -> Text { "{share.text().without_trailing_zeros()}%" }

@@ -7,9 +7,11 @@ awk 'BEGIN {
   print "lot,liters,varietal,vintage,region"
   for (i = 1; i <= 10000; i++) print "T" i ",9223372036854775807,Grape " i "," i ",Region " i
 }' > lots.csv
+printf 'jurisdiction,varietal,vintage,region\nLenient,0.01,0.01,0.01\n' > jurisdictions.csv
 trial=$(awk 'BEGIN { for (i = 1; i <= 10000; i++) print "T" i "=0.01" }')
 
-"$PROGRAM" --lots lots.csv --liters 9223372036854775807 --remainder T7 $trial > out
+"$PROGRAM" --lots lots.csv --jurisdictions jurisdictions.csv \
+  --liters 9223372036854775807 --remainder T7 $trial > out
 
 expect_lines() {
   found=$(grep -c -- "$2" out) || true
@@ -18,3 +20,7 @@ expect_lines() {
 
 expect_lines 9999 '^T.* 922,337,203,685,477 L'
 expect_lines 1 '^T7 .* 922,337,203,691,284 L.*remainder of 5,807 L$'
+
+# Rounding down leaves every lot but T7 a liter short of its 0.01%.
+expect_lines 3 '^pass .* +5,806 L$'
+expect_lines 29997 '^FAIL .* -1 L$'
