@@ -125,3 +125,91 @@ test "lost output exits with 3" with scenarios {
     expect process.wait_for_exit(1m) == 3
   })
 }
+
+// Few values, so that lots often share one.
+type Choice = Int where 0 <= it <= 2
+type Hundredths = Int where 1 <= it <= 10_000
+type SmallVolume = Int where 1 <= it <= 999
+data SampleLot { hundredths: Hundredths, varietal: Choice, vintage: Choice, region: Choice }
+
+fn as_percent(hundredths: Int) -> Text { "{hundredths / 100}.{(hundredths % 100).zero_pad(2)}" }
+
+// Cuts the shares down, or tops up the last, so that they make 100%.
+fn shares_of(lots: [SampleLot]) -> List<Int> {
+  var shares = List<Int>()
+  for lot in lots[1..] { shares.push(min(lot.hundredths, 10_000 - shares.sum())) }
+  shares + [10_000 - shares.sum()]
+}
+
+// Reads the claims off the printed table, as "result kind name margin".
+fn printed_claims(output: Str) -> List<Text> {
+  rows = output.lines().map(line => line.words().list())
+  rows
+    .filter(row => row.first() == "pass" or row.first() == "FAIL")
+    .map(row => "{row[0]} {row[1]} {row[2]} {row[row.size - 2].trim_prefix("+")}")
+}
+
+test "what's printed matches a model that counts liter by liter" (
+  lots: [SampleLot; 4],
+  volume: SmallVolume,
+  remainder_lot: Choice,
+  minimums: [Hundredths; 3],
+) with scenarios {
+  shares = shares_of(lots)
+  var draws = List.filled(4, 0)
+  for at, share in shares {
+    while (draws[at] + 1) * 10_000 <= volume * share { draws[at] += 1 }
+  }
+
+  while draws.sum() < volume { draws[remainder_lot] += 1 }
+
+  cells = lots.map(lot => ["V{lot.varietal}", "202{lot.vintage}", "R{lot.region}"])
+  var expected = List<Text>()
+  for column, kind in ["varietal", "vintage", "region"] {
+    var needed = 0, matching = Map<Text, Int>()
+    while needed * 10_000 < volume * minimums[column] { needed += 1 }
+    for at, row in cells { matching.get_or_insert(row[column], 0) += draws[at] }
+    for name, liters in matching {
+      expected.push(
+        "{if liters >= needed { "pass" } else { "FAIL" }} {kind} {name} {liters - needed}"
+      )
+    }
+  }
+
+  var sheet = "lot,liters,varietal,vintage,region", trial = ""
+  for at, row in cells {
+    sheet += "\nT{at},999,{row.join(",")}"
+    trial += " T{at}={as_percent(shares[at])}"
+  }
+
+  with_tool(() => {
+    write_file("lots.csv", sheet)
+    write_file("places.csv", "{jurisdictions_header}\nHome,{minimums.map(as_percent).join(",")}")
+    output = run_command("{files} --liters {volume} --remainder T{remainder_lot}{trial}").stdout
+    expect output.lines()[1..5].map(line => line.words().get(2)?.to_int() else panic("no draw"))
+      == draws
+    expect printed_claims(output).sorted() == expected.sorted()
+  })
+}
+
+// Changes one byte of a file, or cuts the file there.
+test "a damaged file gives a whole answer or only an error" (
+  damages_lots: Bool,
+  position: u16,
+  new_byte: u8?,
+) with scenarios {
+  var contents = copy (if damages_lots { lots_csv } else { jurisdictions_csv }).bytes
+  at = Int(position) % contents.size
+  if new_byte is some(byte) { contents[at] = byte } else { contents.truncate(at) }
+
+  with_tool(() => {
+    write_file(if damages_lots { "lots.csv" } else { "places.csv" }, contents)
+    outcome = make(1001, "A=87.5 B=12.5")
+    if outcome.exit_code == 0 {
+      expect outcome.stdout.contains("Label claims in") and outcome.stderr == ""
+    } else {
+      expect outcome.exit_code is 1 | 2
+      expect outcome.stdout == "" and outcome.stderr.starts_with("blend: ")
+    }
+  })
+}
