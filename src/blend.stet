@@ -129,8 +129,6 @@ fn plan_draws(cellar: Cellar, trial: Trial, volume: Volume, remainder: Liters) -
         + (if _rest.has(trial.remainder_lot) { remainder } else { 0 })
       == volume
 
-    prove floor_share(share, volume) + remainder <= volume
-    prove not draws.has(name)
     lot = cellar.get(name) else fail :unknown_lot(name)
     extra = if name == trial.remainder_lot { remainder } else { 0 }
     draws[name] = Draw { lot, liters: rounded_down(share, volume) + extra }
@@ -166,17 +164,6 @@ fn rounding_remainder(shares: Map<Text, Percent>, volume: Volume) -> Liters {
   claim every _, share in shares { floor_share(share, volume) + result <= volume }
 
   proof floors_fall_just_short(shares.values(), volume)
-  prove maps.sum(shares, share => share.units) == shares.values().sum(share => share.units)
-  prove maps.sum(shares, share => floor_share(share, volume))
-    == shares.values().sum(share => floor_share(share, volume))
-  prove 0 <= left_over(shares, volume) < shares.size
-  proof sum_same(
-    shares.entry_list(),
-    entry => rounded_down(entry.value, volume),
-    entry => floor_share(entry.value, volume),
-  )
-  prove maps.sum(shares, share => rounded_down(share, volume))
-    == maps.sum(shares, share => floor_share(share, volume))
   Int(volume - maps.sum(shares, share => rounded_down(share, volume)))
 }
 
