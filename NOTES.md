@@ -12,3 +12,14 @@
 4. A label claim passes when the matching liters that are really drawn meet the threshold, and never when they fall short by however little.
 5. A claim's margin is the liters that it has to spare, or that it lacks.
 6. The same trial at the same volume always gives the same draws.
+
+## Other rules
+- The remainder lot has to be in the trial, so that a typo can't add a foreign wine. It may be there at 0%.
+- A refused blend prints no draws, and names every tank that's short.
+- Varietals and regions match whatever their case, but accents and synonyms count: Shiraz isn't Syrah. Names of lots and jurisdictions are exact.
+- A lot or a jurisdiction that's listed twice is refused, and so is a file with no jurisdiction.
+- A threshold is above 0% and at most 100%, with at most two decimal places. Numbers that are too fine are refused, and never rounded.
+- Wine whose varietal, vintage or region is blank still counts toward the blend's volume.
+- Every varietal, vintage and region of the trial's lots is judged by itself, in every jurisdiction of the file. Claims that pass come first.
+- The share that's printed beside a claim is rounded down, so a claim that fails never seems to reach its minimum.
+- A CSV may be separated by commas, semicolons, tabs or bars. Its columns may be in any order or case, and other columns and empty rows are ignored.
