@@ -35,6 +35,36 @@ spec fn described_liters(blend: Blend, label_claim: LabelClaim) -> Int {
     .sum(draw => if is_described_by(draw.lot, label_claim) { draw.liters } else { 0 })
 }
 
+// Whether two claims differ at most in how they're spelled.
+spec fn is_same_claim(a: LabelClaim, b: LabelClaim) -> Bool {
+  match a {
+    :varietal(name) => b is :varietal(other) and other.key == name.key
+    :vintage(year) => b is :vintage(other) and other == year
+    :region(name) => b is :region(other) and other.key == name.key
+  }
+}
+
+spec fn is_in_blend(blend: Blend, label_claim: LabelClaim) -> Bool {
+  any _, draw in blend.draws { is_described_by(draw.lot, label_claim) }
+}
+
+spec fn has_no_repeats(claims: [LabelClaim]) -> Bool {
+  every later in 0..claims.size {
+    every earlier in 0..later { not is_same_claim(claims[earlier], claims[later]) }
+  }
+}
+
+// Each varietal, vintage and region of the blend's lots is listed once, and nothing else is.
+spec fn lists_each_once(claims: [LabelClaim], blend: Blend) -> Bool {
+  has_no_repeats(claims)
+    and (every listed in claims { is_in_blend(blend, listed) })
+    and every possible: LabelClaim {
+      if is_in_blend(blend, possible) {
+        any listed in claims { is_same_claim(listed, possible) }
+      }
+    }
+}
+
 spec fn reaches(liters: Int, volume: Int, threshold: Threshold) -> Bool {
   liters * 10_000 >= volume * threshold.units
 }
@@ -68,16 +98,39 @@ pub fn judge(blend: Blend, label_claim: LabelClaim, thresholds: Thresholds) -> V
 // Judges each varietal, then each vintage, then each region that the blend's lots have. Each comes
 // once, spelled as its first lot spells it.
 pub fn judge_all(blend: Blend, thresholds: Thresholds) -> List<Verdict> {
+  claim every verdict in result { verdict == judge(blend, verdict.label_claim, thresholds) }
+  claim lists_each_once(result.map(verdict => verdict.label_claim), blend)
+
+  claims_in(blend).map(label_claim => judge(blend, label_claim, thresholds))
+}
+
+fn claims_in(blend: Blend) -> List<LabelClaim> {
+  claim lists_each_once(result, blend)
+
   var varietals = Map<Text, Name>(), vintages = Set<Year>(), regions = Map<Text, Name>()
   for _, draw in blend.draws {
+    invariant every key, name in varietals {
+      name.key == key and is_in_blend(blend, :varietal(name))
+    }
+
+    invariant every year in vintages { is_in_blend(blend, :vintage(year)) }
+    invariant every key, name in regions { name.key == key and is_in_blend(blend, :region(name)) }
+    invariant every lot_name, done in blend.draws {
+      if not _rest.has(lot_name) {
+        (if done.lot.varietal is some(name) { varietals.has(name.key) })
+          and (if done.lot.vintage is some(year) { vintages.has(year) })
+          and (if done.lot.region is some(name) { regions.has(name.key) })
+      }
+    }
+
     if draw.lot.varietal is some(name) { _ = varietals.get_or_insert(name.key, name) }
     if draw.lot.vintage is some(year) { vintages.add(year) }
     if draw.lot.region is some(name) { _ = regions.get_or_insert(name.key, name) }
   }
 
-  varietals.map((_, name) => judge(blend, :varietal(name), thresholds))
-    + vintages.map(year => judge(blend, :vintage(year), thresholds))
-    + regions.map((_, name) => judge(blend, :region(name), thresholds))
+  varietals.map((_, name) => LabelClaim.varietal(name))
+    + vintages.map(year => LabelClaim.vintage(year))
+    + regions.map((_, name) => LabelClaim.region(name))
 }
 
 fn Thresholds.for_claim(self, label_claim: LabelClaim) -> Threshold {
