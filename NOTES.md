@@ -4,6 +4,7 @@
 - **Do regions nest?** SPEC.md gives a lot a region and a jurisdiction a threshold for it. So each lot has one region, and wine listed as Oakville doesn't count toward Napa Valley. Where real law gives a state and a smaller area different thresholds, list them as two jurisdictions.
 - **Can a lot be a blend itself?** A lot is taken to be wholly of its varietal, vintage and region. Where that isn't so, leave the cell blank, and the lot supports no claim of that kind.
 - **What if the named lot has no room for the remainder?** The blend is refused. Moving the remainder to another lot would change the recipe without the winemaker's say.
+- **Should a trial with a mistake in it also be told which tanks are short?** It isn't. A refusal gives the first of these reasons that applies: the percentages don't make 100, the remainder lot isn't in the trial, a lot is unknown, tanks are short. Until the first three are mended, the liters needed would be those of a blend that nobody means to make.
 
 ## Rules that must always hold
 1. The draws add up to exactly the volume that I asked for.
@@ -15,7 +16,7 @@
 
 ## Other rules
 - The remainder lot has to be in the trial, so that a typo can't add a foreign wine. It may be there at 0%.
-- A refused blend prints no draws, and names every tank that's short.
+- A refused blend prints no draws. If it's refused for lack of wine, it names every tank that's short, in the trial's order, with the liters that the tank holds and the liters needed from it.
 - Varietals and regions match whatever their case, but accents and synonyms count: Shiraz isn't Syrah. Names of lots and jurisdictions are exact.
 - A lot or a jurisdiction that's listed twice is refused, and so is a file with no jurisdiction.
 - A threshold is above 0% and at most 100%, with at most two decimal places. Numbers that are too fine are refused, and never rounded.

@@ -23,6 +23,7 @@ pub type Blend {
 
 pub data Shortage { lot: Text, needed: Liters, available: Liters }
 
+// If several of these apply, the first is given.
 pub type Refusal =
   | wrong_total(hundredths: i128)  // the percentages don't add up to 100
   | remainder_lot_not_in_trial(Text)
@@ -58,12 +59,52 @@ spec fn follows_trial(draws: Map<Text, Draw>, cellar: Cellar, trial: Trial, volu
   }
 }
 
+spec fn is_short(cellar: Cellar, trial: Trial, volume: Int, name: Text) -> Bool {
+  trial.shares.get(name) is some(share)
+    and cellar.get(name) is some(lot)
+    and owed(trial, volume, name, share) > lot.available
+}
+
+// Every tank that's short is listed once, in the trial's order, with what it owes and what it
+// holds.
+spec fn lists_short_tanks(
+  shortages: [Shortage],
+  cellar: Cellar,
+  trial: Trial,
+  volume: Int,
+) -> Bool {
+  shortages.map(shortage => shortage.lot)
+      == trial.shares.keys().filter(name => is_short(cellar, trial, volume, name))
+    and every shortage in shortages {
+      trial.shares.get(shortage.lot) is some(share)
+        and shortage.needed == owed(trial, volume, shortage.lot, share)
+        and cellar.get(shortage.lot)?.available == shortage.available
+    }
+}
+
+// The refusal is true, and no earlier case of Refusal applies.
+spec fn is_first_reason(refusal: Refusal, cellar: Cellar, trial: Trial, volume: Int) -> Bool {
+  total = trial.shares.values().sum(share => share.units)
+  is_well_formed = total == 10_000 and trial.shares.has(trial.remainder_lot)
+  match refusal {
+    :wrong_total(hundredths) => hundredths == total and total != 10_000
+    :remainder_lot_not_in_trial(name) =>
+      total == 10_000 and name == trial.remainder_lot and not trial.shares.has(name)
+    :unknown_lot(name) => is_well_formed and trial.shares.has(name) and not cellar.has(name)
+    :not_enough_wine(shortages) => is_well_formed
+      and (every name, _ in trial.shares { cellar.has(name) })
+      and lists_short_tanks(shortages, cellar, trial, volume)
+  }
+}
+
 // Works out how much to draw from each lot to make `volume` liters of the trial.
 pub fn scale(cellar: Cellar, trial: Trial, volume: Volume) -> Blend fails Refusal {
   claim succeeds == can_be_made(cellar, trial, volume)
+  claim if fails refusal { is_first_reason(refusal, cellar, trial, volume) }
   claim if succeeds { result.volume == volume }
   claim if succeeds { result.remainder == left_over(trial.shares, volume) }
   claim if succeeds { follows_trial(result.draws, cellar, trial, volume) }
+  claim if succeeds { result.draws.keys() == trial.shares.keys() }
 
   // Rounding never moves as much as a liter for each lot.
   claim if succeeds { result.remainder < trial.shares.size }
@@ -118,11 +159,17 @@ fn plan_draws(cellar: Cellar, trial: Trial, volume: Volume, remainder: Liters) -
   proved require trial.shares.has(trial.remainder_lot), remainder == left_over(trial.shares, volume)
   proved require every _, share in trial.shares { floor_share(share, volume) + remainder <= volume }
   claim succeeds == every name, _ in trial.shares { cellar.has(name) }
+  claim if fails refusal {
+    refusal is :unknown_lot(name) and trial.shares.has(name) and not cellar.has(name)
+  }
+
   claim if succeeds { follows_trial(result, cellar, trial, volume) }
+  claim if succeeds { result.keys() == trial.shares.keys() }
   claim if succeeds { maps.sum(result, draw => draw.liters) == volume }
 
   var draws = Map<Text, Draw>()
   for name, share in trial.shares {
+    invariant draws.keys() + _rest.keys() == trial.shares.keys()
     invariant every done, _ in draws { not _rest.has(done) }
     invariant maps.sum(draws, draw => draw.liters)
         + _rest.entry_list().sum(entry => floor_share(entry.value, volume))
@@ -139,6 +186,13 @@ fn plan_draws(cellar: Cellar, trial: Trial, volume: Volume, remainder: Liters) -
 
 fn find_shortages(draws: Map<Text, Draw>) -> List<Shortage> {
   claim result.is_empty() == every _, draw in draws { draw.liters <= draw.lot.available }
+  claim result.map(shortage => shortage.lot) == draws.keys()
+    .filter(name => draws.get(name) is some(draw) and draw.liters > draw.lot.available)
+  claim every shortage in result {
+    draws.get(shortage.lot) is some(draw)
+      and shortage.needed == draw.liters
+      and shortage.available == draw.lot.available
+  }
 
   var shortages = List<Shortage>()
   for name, draw in draws {

@@ -63,3 +63,12 @@ test "a trial that makes no sense is refused" {
   expect scale(cellar, trial_of([("A", 100)], "B"), 10) fails :remainder_lot_not_in_trial("B")
   expect scale(cellar, trial_of([("A", 100), ("X", 0)], "A"), 10) fails :unknown_lot("X")
 }
+
+test "a trial with several faults is refused for the first reason" {
+  cellar = tanks([("A", 0)])
+  expect scale(cellar, trial_of([("A", 50), ("X", 40)], "B"), 10) fails :wrong_total(9000)
+  expect scale(cellar, trial_of([("A", 50), ("X", 50)], "B"), 10) fails :remainder_lot_not_in_trial(
+    "B"
+  )
+  expect scale(cellar, trial_of([("A", 50), ("X", 50)], "A"), 10) fails :unknown_lot("X")
+}
