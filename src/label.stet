@@ -18,6 +18,7 @@ pub data Verdict {
   passes: Bool,
   threshold: Threshold,
   matching: Liters,  // the wine in the blend that supports the claim
+  share: Percent,    // that wine's part of the blend, rounded down
   needed: Liters,    // the fewest whole liters that meet the threshold
   margin: Int,       // the liters to spare, which is negative if the claim fails
 }
@@ -83,16 +84,20 @@ pub fn judge(blend: Blend, label_claim: LabelClaim, thresholds: Thresholds) -> V
   claim reaches(result.needed, blend.volume, result.threshold)
   claim not reaches(result.needed - 1, blend.volume, result.threshold)
   claim result.margin == result.matching - result.needed
+  claim result.share.units == result.matching * 10_000 / blend.volume
 
-  // The margin never contradicts the verdict, and a label never names a wine that isn't there.
+  // Neither the margin nor the share ever contradicts the verdict, and a label never names a wine
+  // that isn't there.
   claim result.passes == (result.margin >= 0)
+  claim result.passes == (result.share >= result.threshold)
   claim if result.passes { result.matching > 0 }
 
   threshold = thresholds.for_claim(label_claim)
   matching = matching_liters(blend, label_claim)
+  share = share_of(matching, blend.volume)
   needed = liters_needed(blend.volume, threshold)
   passes = meets(matching, blend.volume, threshold)
-  Verdict { label_claim, passes, threshold, matching, needed, margin: matching - needed }
+  Verdict { label_claim, passes, threshold, matching, share, needed, margin: matching - needed }
 }
 
 // Judges each varietal, then each vintage, then each region that the blend's lots have. Each comes
@@ -159,6 +164,13 @@ fn matching_liters(blend: Blend, label_claim: LabelClaim) -> Liters {
 // Compares by multiplying, so that no rounding can tip a verdict.
 fn meets(matching: Liters, volume: Volume, threshold: Threshold) -> Bool {
   i128(matching) * whole >= i128(volume) * threshold.units
+}
+
+// Rounds down, so that a claim that fails never seems to reach its minimum.
+fn share_of(matching: Liters, volume: Volume) -> Percent {
+  require matching <= volume
+
+  Percentage.units(Int(i128(matching) * whole / volume))
 }
 
 fn liters_needed(volume: Volume, threshold: Threshold) -> Liters {

@@ -78,7 +78,7 @@ fn run(options: Options) {
 
   var output = report.draws(blend, trial)
   for name, thresholds in jurisdictions {
-    output += "\n" + report.claims(name, blend, label.judge_all(blend, thresholds))
+    output += "\n" + report.claims(name, label.judge_all(blend, thresholds))
   }
 
   io.write_stdout(output) catch e {

@@ -29,6 +29,10 @@ fn error(exit_code: u8, message: Str) -> CommandResult {
   CommandResult { exit_code, stderr: "blend: {message}\n" }
 }
 
+fn words_of_last_line(outcome: CommandResult) -> Text {
+  (outcome.stdout.lines().last() else "").words().list().join(" ")
+}
+
 test "the draws are printed, and then each jurisdiction's claims" with scenarios {
   with_tool(() => {
     expect make(1001, "A=87.5 B=12.5%") == CommandResult {
@@ -56,6 +60,24 @@ test "the draws are printed, and then each jurisdiction's claims" with scenarios
 
         """,
     }
+  })
+}
+
+test "a claim that misses by less than 0.01% doesn't seem to reach its minimum" with scenarios {
+  with_tool(() => {
+    write_file(
+      "lots.csv",
+      "{lots_csv.lines()[0]}\nA,{Int.max_value()},,,\nB,{Int.max_value()},Syrah,,",
+    )
+    write_file("places.csv", "{jurisdictions_header}\nHome,75,95,85")
+    expect words_of_last_line(make(100_000, "A=25 B=75"))
+      == "pass varietal Syrah 75% 75% 75,000 L 75,000 L 0 L"
+
+    // The remainder goes to A, which leaves the Syrah at 74.99925%, and then closer still.
+    expect words_of_last_line(make(100_001, "A=25 B=75"))
+      == "FAIL varietal Syrah 74.99% 75% 75,000 L 75,001 L -1 L"
+    expect words_of_last_line(make(Int.max_value(), "A=25 B=75"))
+      .starts_with("FAIL varietal Syrah 74.99% 75% ")
   })
 }
 

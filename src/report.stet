@@ -2,7 +2,7 @@
 import printf
 import unicode
 import ./blend { Blend, Refusal, Trial }
-import ./cellar { Percentage, whole }
+import ./cellar { Percentage }
 import ./label { LabelClaim, Verdict }
 
 pub fn draws(blend: Blend, trial: Trial) -> Text {
@@ -20,7 +20,7 @@ pub fn draws(blend: Blend, trial: Trial) -> Text {
 }
 
 // Lists the claims that pass, and then those that fail.
-pub fn claims(jurisdiction: Str, blend: Blend, verdicts: [Verdict]) -> Text {
+pub fn claims(jurisdiction: Str, verdicts: [Verdict]) -> Text {
   heading = "Label claims in {printf.replace_control_chars(jurisdiction)}\n"
   if verdicts.is_empty() {
     return heading + "None: no lot has a varietal, a vintage or a region.\n"
@@ -33,7 +33,7 @@ pub fn claims(jurisdiction: Str, blend: Blend, verdicts: [Verdict]) -> Text {
     rows.push([
       if verdict.passes { "pass" } else { "FAIL" },
       wording(verdict.label_claim),
-      percent(share_of(verdict.matching, blend)),
+      percent(verdict.share),
       percent(verdict.threshold),
       liters(verdict.matching),
       liters(verdict.needed),
@@ -68,14 +68,13 @@ fn wording(label_claim: LabelClaim) -> Text {
   }
 }
 
-// Rounds down, so that a claim that fails never seems to reach its minimum.
-fn share_of(matching: Int, blend: Blend) -> Percentage {
-  Percentage.units(
-    whole.mul_div(matching, blend.volume, :down)
-      else panic("a part of a blend is at most the whole")
-  )
-}
-
 fn percent(share: Percentage) -> Text { "{share.text().without_trailing_zeros()}%" }
 
 fn liters(amount: Int) -> Text { "{amount.with_commas()} L" }
+
+test "a percentage is printed exactly, so two that differ never look alike" {
+  for hundredths in 0..=10_000 {
+    share = Percentage.units(hundredths)
+    expect Percentage.read(percent(share).trim_suffix("%")) == share
+  }
+}

@@ -22,8 +22,8 @@ expect_lines 9999 '^T.* 922,337,203,685,477 L'
 expect_lines 1 '^T7 .* 922,337,203,691,284 L.*remainder of 5,807 L$'
 
 # Rounding down leaves every lot but T7 a liter short of its 0.01%.
-expect_lines 3 '^pass .* +5,806 L$'
-expect_lines 29997 '^FAIL .* -1 L$'
+expect_lines 3 '^pass .* 0\.01%  *0\.01% .* +5,806 L$'
+expect_lines 29997 '^FAIL .* 0%  *0\.01% .* -1 L$'
 
 sed 's/,9223372036854775807,/,1,/' lots.csv > short.csv
 status=0
