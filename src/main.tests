@@ -1,5 +1,6 @@
 // These tests run the real main on a simulated machine.
 import server/scenarios { CommandResult, run_command, start_command, write_file }
+import ./model { Sample }
 
 const lots_csv = """
   lot,liters,varietal,vintage,region
@@ -29,9 +30,12 @@ fn error(exit_code: u8, message: Str) -> CommandResult {
   CommandResult { exit_code, stderr: "blend: {message}\n" }
 }
 
-fn words_of_last_line(outcome: CommandResult) -> Text {
-  (outcome.stdout.lines().last() else "").words().list().join(" ")
+// The lines that were printed, with one space between columns.
+fn unpadded_lines(outcome: CommandResult) -> List<Text> {
+  outcome.stdout.lines().map(line => line.words().list().join(" "))
 }
+
+fn words_of_last_line(outcome: CommandResult) -> Text { unpadded_lines(outcome).last() else "" }
 
 test "the draws are printed, and then each jurisdiction's claims" with scenarios {
   with_tool(() => {
@@ -148,69 +152,40 @@ test "lost output exits with 3" with scenarios {
   })
 }
 
-// Few values, so that lots often share one.
-type Choice = Int where 0 <= it <= 2
-type Hundredths = Int where 1 <= it <= 10_000
-type SmallVolume = Int where 1 <= it <= 999
-data SampleLot { hundredths: Hundredths, varietal: Choice, vintage: Choice, region: Choice }
-
-fn as_percent(hundredths: Int) -> Text { "{hundredths / 100}.{(hundredths % 100).zero_pad(2)}" }
-
-// Cuts the shares down, or tops up the last, so that they make 100%.
-fn shares_of(lots: [SampleLot]) -> List<Int> {
-  var shares = List<Int>()
-  for lot in lots[1..] { shares.push(min(lot.hundredths, 10_000 - shares.sum())) }
-  shares + [10_000 - shares.sum()]
+fn run_sample(sample: Sample, tanks: [Int]) -> CommandResult {
+  write_file("lots.csv", sample.lots_csv(tanks))
+  write_file("places.csv", sample.jurisdictions_csv())
+  run_command("{files} {sample.arguments()}")
 }
 
-// Reads the claims off the printed table, as "result kind name margin".
-fn printed_claims(output: Str) -> List<Text> {
-  rows = output.lines().map(line => line.words().list())
-  rows
-    .filter(row => row.first() == "pass" or row.first() == "FAIL")
-    .map(row => "{row[0]} {row[1]} {row[2]} {row[row.size - 2].trim_prefix("+")}")
-}
-
-test "what's printed matches a model that counts liter by liter" (
-  lots: [SampleLot; 4],
-  volume: SmallVolume,
-  remainder_lot: Choice,
-  minimums: [Hundredths; 3],
-) with scenarios {
-  shares = shares_of(lots)
-  var draws = List.filled(4, 0)
-  for at, share in shares {
-    while (draws[at] + 1) * 10_000 <= volume * share { draws[at] += 1 }
-  }
-
-  while draws.sum() < volume { draws[remainder_lot] += 1 }
-
-  cells = lots.map(lot => ["V{lot.varietal}", "202{lot.vintage}", "R{lot.region}"])
-  var expected = List<Text>()
-  for column, kind in ["varietal", "vintage", "region"] {
-    var needed = 0, matching = Map<Text, Int>()
-    while needed * 10_000 < volume * minimums[column] { needed += 1 }
-    for at, row in cells { matching.get_or_insert(row[column], 0) += draws[at] }
-    for name, liters in matching {
-      expected.push(
-        "{if liters >= needed { "pass" } else { "FAIL" }} {kind} {name} {liters - needed}"
-      )
-    }
-  }
-
-  var sheet = "lot,liters,varietal,vintage,region", trial = ""
-  for at, row in cells {
-    sheet += "\nT{at},999,{row.join(",")}"
-    trial += " T{at}={as_percent(shares[at])}"
-  }
-
+test "all that's printed matches a slow model" (sample: Sample) with scenarios {
   with_tool(() => {
-    write_file("lots.csv", sheet)
-    write_file("places.csv", "{jurisdictions_header}\nHome,{minimums.map(as_percent).join(",")}")
-    output = run_command("{files} --liters {volume} --remainder T{remainder_lot}{trial}").stdout
-    expect output.lines()[1..5].map(line => line.words().get(2)?.to_int() else panic("no draw"))
-      == draws
-    expect printed_claims(output).sorted() == expected.sorted()
+    outcome = run_sample(sample, sample.tanks())
+    expect outcome.exit_code == 0 and outcome.stderr == ""
+    expect unpadded_lines(outcome) == sample.answer()
+  })
+}
+
+// The liters that a tank lacks, unless it would be less than empty.
+type Shortfall = Int where it >= 1
+
+test "a refusal names the tanks that a slow model finds short" (
+  sample: Sample,
+  shortfalls: [Shortfall?; 5],
+) with scenarios {
+  var tanks = sample.tanks()
+  for at, draw in sample.draws() {
+    if shortfalls[at] is some(shortfall) { tanks[at] = max(draw - shortfall, 0) }
+  }
+
+  complaints = sample.complaints(tanks)
+  with_tool(() => {
+    outcome = run_sample(sample, tanks)
+    if complaints.is_empty() {
+      expect outcome.exit_code == 0
+    } else {
+      expect outcome == CommandResult { exit_code: 1, stderr: complaints }
+    }
   })
 }
 
