@@ -64,15 +64,65 @@ pub fn read_jurisdictions(text: Str) -> Map<Text, Thresholds> {
   jurisdictions
 }
 
-// Passes each row to `handle` with its line number, apart from the empty rows that spreadsheets
-// leave.
+// Passes each row that isn't empty to `handle`, with its line number.
 fn each_row<Row: csv.Csv + Owned>(text: Str, handle: fn(Row, Int) fails Problem) {
-  var reader = csv.named_reader(text, csv.guess_separator(text))
-  reader.rename_columns(name => name.trim().lower_ascii())
+  wanted = csv.column_names<Row>()
+  separator = find_separator(text, wanted)
+  tidy = tidied(text, separator, wanted)
+  var reader = csv.named_reader(tidy, separator)
   while reader.next() {
-    if reader.row.all(cell => cell.is_blank()) { continue }
     handle(reader.decode<Row>(csv.RecordOptions { trim_cells: true }), reader.line)
   }
+}
+
+const separators: List<csv.Separator> = [',', ';', '\t', '|']
+
+// Empty rows can mislead a guess, so that's only for a file that's going to be refused.
+fn find_separator(text: Str, wanted: [Text]) -> csv.Separator {
+  for separator in separators {
+    // A quoted cell is malformed if it's read with the wrong separator.
+    header = read_header(text, separator) catch _ { continue }
+    names = column_names(header, wanted)
+    if wanted.all(name => names.has(name)) { return separator }
+  }
+
+  csv.guess_separator(text)
+}
+
+fn read_header(text: Str, separator: csv.Separator) -> List<Text> {
+  var reader = csv.reader(text, separator)
+  while reader.next() {
+    if not is_empty_row(reader.row) { return reader.row }
+  }
+
+  []
+}
+
+fn is_empty_row(cells: [Text]) -> Bool { cells.all(cell => cell.is_blank()) }
+
+// Leaves out the empty rows that spreadsheets save, which a named reader would take for the header
+// or refuse for their length, and tidies the header. Each row stays on its line, for the errors.
+fn tidied(text: Str, separator: csv.Separator, wanted: [Text]) -> Text {
+  var reader = csv.reader(text, separator), writer = csv.Writer.for_programs(separator, :lf)
+  var tidy = "", line = 1
+  while reader.next() {
+    if is_empty_row(reader.row) { continue }
+    writer.write_row(if tidy.is_empty() { column_names(reader.row, wanted) } else { reader.row })
+    written = "\n".repeat(reader.line - line) + writer.take_text()
+    tidy += written
+    line += written.count("\n")
+  }
+
+  tidy
+}
+
+// A named reader refuses a name that's repeated, so a repeat that isn't wanted loses its name.
+fn column_names(header: [Text], wanted: [Text]) -> List<Text> {
+  var seen = Set<Text>()
+  header.map(cell => {
+    name = cell.trim().lower_ascii()
+    if seen.add(name) or wanted.has(name) { name } else { "" }
+  })
 }
 
 fn optional_name(cell: Str) -> Name? {

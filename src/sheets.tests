@@ -23,6 +23,82 @@ test "a spreadsheet's export is read as it is" {
   expect cellar["T1"] == Lot { available: 40, vintage: 2022 }
 }
 
+test "an empty row is ignored wherever it is, and however many cells it has" {
+  header = "lot,liters,varietal,vintage,region"
+  empty = each("", "  ", ",,", ",,,,", ", ,,,,,,", "\"\n\",")
+  expect read_cellar("{empty}\n{header}\n{empty}\nT1,5,,,\n{empty}").keys() == ["T1"]
+}
+
+test "a row of spaces above the header doesn't hide the separator" {
+  expect read_cellar(" \nlot|liters|varietal|vintage|region\nT1|5|||").keys() == ["T1"]
+}
+
+test "empty rows and line breaks in cells count toward a problem's line" {
+  expect read_cellar(
+    ",,\nlot,liters,varietal,vintage,region,notes\nT1,5,,,,\"a\r\nb\"\n \nT1,6,,,,"
+  ) fails Problem { line: 6, message: "lot T1 is listed twice" }
+}
+
+test "a column may be repeated only if it's ignored" {
+  header = "lot,liters,varietal,vintage,region"
+  expect read_cellar("{header},notes,{each("notes", "Notes")}\nT1,5,,,,oak,new").keys() == ["T1"]
+  expect read_cellar("{header},{each("liters", " Liters")}\nT1,5,,,,900") fails csv.ParseError {
+    line: 1,
+    kind: :duplicate_column,
+  }
+}
+
+type Quarter = Int where 0 <= it <= 3
+
+// How a spreadsheet might have saved a table.
+data Layout {
+  separator: Quarter,
+  is_upper_case: Bool,
+  ends_lines_with_cr: Bool,
+  other_columns: Quarter,
+  column_ranks: [u8; 8],
+  empty_rows: [(u8, Quarter)?; 3],  // where each goes, and how many separators it has
+}
+
+fn Layout.write(self, rows: [List<Text>]) -> Text {
+  separator = [",", ";", "\t", "|"][@separator]
+  var lines = List<Text>()
+  for at, row in rows {
+    others = List.filled(@other_columns, Text(if at == 0 { "notes" } else { `"a,b;c|d ""e"""` }))
+    cells =
+      row.map(cell => if at == 0 and @is_upper_case { cell.upper_ascii() } else { cell }) + others
+    order = List.filled_by(cells.size, column => column).sorted_by(column => @column_ranks[column])
+    lines.push(order.map(column => cells[column]).join(separator))
+  }
+
+  for empty_row in @empty_rows {
+    if empty_row is some((position, width)) {
+      lines.insert(Int(position) % (lines.size + 1), " " + separator.repeat(width))
+    }
+  }
+
+  lines.join(if @ends_lines_with_cr { "\r\n" } else { "\n" })
+}
+
+test "a file's layout makes no difference to what's read" (layout: Layout) {
+  expect read_cellar(layout.write([
+    ["lot", "liters", "varietal", "vintage", "region"],
+    ["T1", "500", "Merlot", "2023", "Napa"],
+    ["T2", "7", "", "", ""],
+  ]))
+    == Map.of_pairs([
+      (
+        Text("T1"),
+        Lot { available: 500, varietal: Name("Merlot"), vintage: 2023, region: Name("Napa") },
+      ),
+      (Text("T2"), Lot { available: 7 }),
+    ])
+  expect read_jurisdictions(layout.write([
+    ["jurisdiction", "varietal", "vintage", "region"],
+    ["North", "75", "95.5", "85"],
+  ])).values() == [Thresholds { varietal: 75, vintage: 95.5, region: 85 }]
+}
+
 test "a bad lot is refused, with its line" {
   expect lots("T1,5,,,\n\nT1,6,,,") fails Problem { line: 4, message: "lot T1 is listed twice" }
   expect lots(",5,,,") fails Problem { line: 2, message: "the lot has no name" }
@@ -44,6 +120,7 @@ test "a missing column or a stray comma is refused" {
     ..,
   }
 
+  expect lots("T1,5,,") fails csv.ParseError { line: 2, kind: :wrong_cell_count }
   expect lots("T1,1,200,,,") fails csv.ParseError { line: 2, kind: :wrong_cell_count }
 }
 
