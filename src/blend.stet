@@ -99,6 +99,7 @@ spec fn is_first_reason(refusal: Refusal, cellar: Cellar, trial: Trial, volume: 
 
 // Works out how much to draw from each lot to make `volume` liters of the trial.
 pub fn scale(cellar: Cellar, trial: Trial, volume: Volume) -> Blend fails Refusal {
+  claim never panics
   claim succeeds == can_be_made(cellar, trial, volume)
   claim if fails refusal { is_first_reason(refusal, cellar, trial, volume) }
   claim if succeeds { result.volume == volume }

@@ -72,6 +72,7 @@ spec fn reaches(liters: Int, volume: Int, threshold: Threshold) -> Bool {
 
 // Judges one claim by the liters that are really drawn, and not by the trial's percentages.
 pub fn judge(blend: Blend, label_claim: LabelClaim, thresholds: Thresholds) -> Verdict {
+  claim never panics
   claim result.label_claim == label_claim
   claim result.threshold == match label_claim {
     :varietal(_) => thresholds.varietal
@@ -103,6 +104,7 @@ pub fn judge(blend: Blend, label_claim: LabelClaim, thresholds: Thresholds) -> V
 // Judges each varietal, then each vintage, then each region that the blend's lots have. Each comes
 // once, spelled as its first lot spells it.
 pub fn judge_all(blend: Blend, thresholds: Thresholds) -> List<Verdict> {
+  claim never panics
   claim every verdict in result { verdict == judge(blend, verdict.label_claim, thresholds) }
   claim lists_each_once(result.map(verdict => verdict.label_claim), blend)
 
