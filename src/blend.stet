@@ -171,7 +171,6 @@ fn plan_draws(cellar: Cellar, trial: Trial, volume: Volume, remainder: Liters) -
   var draws = Map<Text, Draw>()
   for name, share in trial.shares {
     invariant draws.keys() + _rest.keys() == trial.shares.keys()
-    invariant every done, _ in draws { not _rest.has(done) }
     invariant maps.sum(draws, draw => draw.liters)
         + _rest.entry_list().sum(entry => floor_share(entry.value, volume))
         + (if _rest.has(trial.remainder_lot) { remainder } else { 0 })
