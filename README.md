@@ -42,13 +42,22 @@ It exits with 0 if the blend can be made, even if some claims fail, with 1 if it
 
 ## What's proved
 
-For every input to `scale` and `judge`:
+For every input to `scale`, `judge` and `judge_all`:
 
 - The draws add up to exactly the volume asked for, and none is more than its tank holds.
-- Each lot of the trial gives its percentage rounded down, the named lot also gives the remainder, and no other lot is drawn from. The remainder is fewer liters than the trial has lots.
-- A blend is refused only if the percentages don't make 100, the remainder lot isn't in the trial, a lot is unknown or a tank is short.
+- Each lot of the trial gives its percentage rounded down, the named lot also gives the remainder, and no other lot is drawn from. The draws are in the trial's order, and the remainder is fewer liters than the trial has lots.
+- A blend is refused exactly when the percentages don't make 100, the remainder lot isn't in the trial, a lot is unknown or a tank is short. The refusal gives the first of those reasons that applies, with the real total or the name of a lot at fault.
+- A refusal for lack of wine lists every tank that's short and no other, once each and in the trial's order, with the liters that it holds and the liters needed from it.
 - The same trial at the same volume gives the same draws, in whatever order it lists its lots.
 - A claim passes exactly when its matching liters meet the threshold for its kind. The margin is measured from the fewest whole liters that would pass, so it's negative exactly when the claim fails.
-- The arithmetic can't overflow.
+- A claim's share is rounded down to two places, and reaches the minimum exactly when the claim passes.
+- `judge_all` lists each varietal, vintage and region of the trial's lots once, and nothing else. Each of its verdicts is the one that `judge` gives.
+- None of the three can overflow or panic, as long as memory lasts.
 
-Only tested: reading the files and arguments, which spellings count as the same name, which claims `judge_all` lists, the reason given for a refusal, and printing. The printed draws, verdicts and margins are compared with a slow model on generated trials, and a script runs a trial of 10,000 lots at the largest volume.
+The proofs start from lots, a trial and thresholds that have already been read, and end at the values that those functions return. They take two names to be the same if they have the same `Name.key`.
+
+Only tested:
+
+- **Reading** the files and arguments, and which spellings get the same key. The tests vary a file's layout, and damage it.
+- **Printing,** which includes the liters left in each tank, the order of the claims, which spelling is shown, and that each jurisdiction gets its own thresholds. Every cell that the command prints is compared with a slow model, on generated trials of up to five lots and three jurisdictions, at any volume, with blank cells and several spellings. So are its messages about short tanks.
+- **Size.** A script runs a trial of 10,000 lots at the largest volume, from tanks that are full and from tanks that are short.
