@@ -4,7 +4,7 @@
 - **Do regions nest?** SPEC.md gives a lot a region and a jurisdiction a threshold for it. So each lot has one region, and wine listed as Oakville doesn't count toward Napa Valley. Where real law gives a state and a smaller area different thresholds, list them as two jurisdictions.
 - **Can a lot be a blend itself?** A lot is taken to be wholly of its varietal, vintage and region. Where that isn't so, leave the cell blank, and the lot supports no claim of that kind.
 - **What if the named lot has no room for the remainder?** The blend is refused. Moving the remainder to another lot would change the recipe without the winemaker's say.
-- **Should a trial with a mistake in it also be told which tanks are short?** It isn't. A refusal gives the first of these reasons that applies: the percentages don't make 100, the remainder lot isn't in the trial, a lot is unknown, tanks are short. Until the first three are mended, the liters needed would be those of a blend that nobody means to make.
+- **Should a trial with a mistake in it also be told which tanks are short?** It isn't. A refusal gives the first of these reasons that applies: the percentages don't make 100, the remainder lot isn't in the trial, a lot is unknown, tanks are short. So short tanks are only named once the other three are mended.
 
 ## Rules that must always hold
 1. The draws add up to exactly the volume that I asked for.
