@@ -85,6 +85,19 @@ test "a claim that misses by less than 0.01% doesn't seem to reach its minimum" 
   })
 }
 
+test "a no-break space or a second space doesn't split a wine in two" with scenarios {
+  with_tool(() => {
+    write_file(
+      "lots.csv",
+      "{lots_csv.lines()[0]}\nA,50,Pinot Noir,,Napa Valley\nB,50,Pinot  Noir,,Napa\u{a0}Valley",
+    )
+    expect unpadded_lines(make(100, "A=50 B=50")).last_items(2) == [
+      "pass varietal Pinot Noir 100% 87.5% 100 L 88 L +12 L",
+      "pass region Napa Valley 100% 100% 100 L 100 L 0 L",
+    ]
+  })
+}
+
 test "a blend that can't be made prints no draws, and exits with 1" with scenarios {
   with_tool(() => {
     expect make(10, "A=90 B=9.05") == error(1, "the percentages add up to 99.05, and not to 100")
