@@ -3,7 +3,7 @@
 // the same wine from the tables here.
 
 type Hundredths = Int where 1 <= it <= 10_000
-type Spelling = Int where 0 <= it <= 2
+type Spelling = Int where 0 <= it <= 3
 
 // A row of a table of spellings. There are few, so that lots often share one. Row 0 is blank.
 type Meaning = Int where 0 <= it <= 3
@@ -11,17 +11,17 @@ const blank = 0
 
 // Varietals and regions use the same names, so that mixing up the two would show.
 const names: List<List<Text>> = [
-  ["", " ", "\u{a0}"],
-  ["Mourvèdre", "MOURVE\u{300}DRE", " mourvèdre "],
-  ["Mourvedre", "MOURVEDRE", "mourvedre"],
-  ["Petit Verdot", "petit verdot ", "PETIT VERDOT"],
+  ["", " ", "\u{a0}", "\u{200b}"],
+  ["Mourvèdre", "MOURVE\u{300}DRE", " mourvèdre ", "Mour\u{ad}vèdre"],
+  ["Mourvedre", "MOURVEDRE", "mourvedre", "Mourvedre\u{200b}"],
+  ["Petit Verdot", "petit verdot ", "PETIT VERDOT", "Petit \u{a0}Verdot"],
 ]
 
 const years: List<List<Text>> = [
-  ["", "NV", "nv"],
-  ["2024", " 2024", "2024 "],
-  ["2023", " 2023", "2023 "],
-  ["1999", " 1999", "1999 "],
+  ["", "NV", "nv", "Nv"],
+  ["2024", " 2024", "2024 ", " 2024 "],
+  ["2023", " 2023", "2023 ", " 2023 "],
+  ["1999", " 1999", "1999 ", " 1999 "],
 ]
 
 const kinds = ["varietal", "vintage", "region"]
