@@ -17,7 +17,7 @@
 ## Other rules
 - The remainder lot has to be in the trial, so that a typo can't add a foreign wine. It may be there at 0%.
 - A refused blend prints no draws. If it's refused for lack of wine, it names every tank that's short, in the trial's order, with the liters that the tank holds and the liters needed from it.
-- Varietals and regions match whatever their case, but accents and synonyms count: Shiraz isn't Syrah. Names of lots and jurisdictions are exact.
+- Varietals and regions match whatever their case, however their words are spaced, and whatever invisible characters they hold. But accents, punctuation and synonyms count: Shiraz isn't Syrah. Names of lots and jurisdictions are exact.
 - A lot or a jurisdiction that's listed twice is refused, and so is a file with no jurisdiction.
 - A threshold is above 0% and at most 100%, with at most two decimal places. Numbers that are too fine are refused, and never rounded.
 - Wine whose varietal, vintage or region is blank still counts toward the blend's volume.

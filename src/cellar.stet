@@ -10,11 +10,18 @@ pub type Percent = Percentage where 0 <= it <= 100
 // 100%, in a Percent's units.
 pub const whole = 10_000
 
-// The name of a varietal or a region. People type these, so they're compared by `key`, which
-// ignores case, spaces at the ends, and how an accent was encoded.
+// The name of a varietal or a region. People type and paste these, so they're compared by `key`,
+// which ignores case, invisible characters, how words are spaced, and how an accent was encoded.
 pub type Name { pub readonly text: Text, pub readonly key: Text }
 
-pub fn Name.new(text: Str) -> Name { Name { text, key: unicode.name_key(text) } }
+pub fn Name.new(text: Str) -> Name {
+  var visible = ""
+  for c in text.chars {
+    if not unicode.is_default_ignorable(c) { visible.push_char(c) }
+  }
+
+  Name { text, key: unicode.name_key(unicode.words(visible).join(" ")) }
+}
 
 pub type Year = Int where it >= 1
 
