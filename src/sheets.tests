@@ -23,6 +23,17 @@ test "a spreadsheet's export is read as it is" {
   expect cellar["T1"] == Lot { available: 40, vintage: 2022 }
 }
 
+test "a no-break space beside a name doesn't let a lot be listed twice" {
+  expect lots("T1,900,,,\nT1\u{a0},5,,,") fails Problem {
+    line: 3,
+    message: "lot T1 is listed twice",
+  }
+}
+
+test "a vintage that looks blank is blank" {
+  expect lots("T1,5,,{each("\u{a0}", "\u{200b}")},")["T1"] == Lot { available: 5 }
+}
+
 test "an empty row is ignored wherever it is, and however many cells it has" {
   header = "lot,liters,varietal,vintage,region"
   empty = each("", "  ", ",,", ",,,,", ", ,,,,,,", "\"\n\",")
