@@ -61,12 +61,15 @@ test "a column may be repeated only if it's ignored" {
 
 type Quarter = Int where 0 <= it <= 3
 
+const spaces = ["", " ", "\u{a0}", "\u{202f} \u{3000}"]
+
 // How a spreadsheet might have saved a table.
 data Layout {
   separator: Quarter,
   is_upper_case: Bool,
   ends_lines_with_cr: Bool,
   other_columns: Quarter,
+  padding: [Quarter; 5],  // which of `spaces` go around the cells of each column
   column_ranks: [u8; 8],
   empty_rows: [(u8, Quarter)?; 3],  // where each goes, and how many separators it has
 }
@@ -76,8 +79,15 @@ fn Layout.write(self, rows: [List<Text>]) -> Text {
   var lines = List<Text>()
   for at, row in rows {
     others = List.filled(@other_columns, Text(if at == 0 { "notes" } else { `"a,b;c|d ""e"""` }))
-    cells =
-      row.map(cell => if at == 0 and @is_upper_case { cell.upper_ascii() } else { cell }) + others
+    var cells = List<Text>()
+    for column, cell in row {
+      space = spaces[@padding[column]]
+      cells.push(
+        "{space}{if at == 0 and @is_upper_case { cell.upper_ascii() } else { cell }}{space}"
+      )
+    }
+
+    cells += others
     order = List.filled_by(cells.size, column => column).sorted_by(column => @column_ranks[column])
     lines.push(order.map(column => cells[column]).join(separator))
   }
@@ -107,7 +117,7 @@ test "a file's layout makes no difference to what's read" (layout: Layout) {
   expect read_jurisdictions(layout.write([
     ["jurisdiction", "varietal", "vintage", "region"],
     ["North", "75", "95.5", "85"],
-  ])).values() == [Thresholds { varietal: 75, vintage: 95.5, region: 85 }]
+  ])) == Map.of_pairs([(Text("North"), Thresholds { varietal: 75, vintage: 95.5, region: 85 })])
 }
 
 test "a bad lot is refused, with its line" {
