@@ -23,4 +23,4 @@
 - Wine whose varietal, vintage or region is blank still counts toward the blend's volume.
 - Every varietal, vintage and region of the trial's lots is judged by itself, in every jurisdiction of the file. Claims that pass come first.
 - The share that's printed beside a claim is rounded down, so a claim that fails never seems to reach its minimum.
-- A CSV may be separated by commas, semicolons, tabs or bars. Its columns may be in any order or case, and other columns and empty rows are ignored. A column that's needed may not be there twice, and a row that isn't empty has a cell for every column.
+- A CSV may be separated by commas, semicolons, tabs or bars. Its columns may be in any order or case, and other columns, empty rows and spaces of any kind around a cell are ignored. A column that's needed may not be there twice, and a row that isn't empty has a cell for every column.

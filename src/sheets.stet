@@ -1,5 +1,6 @@
 // Reads the lots and the jurisdictions from CSV. Columns are found by name, and others are ignored.
 import csv
+import unicode
 import ./cellar { Cellar, Liters, Lot, Name, Year }
 import ./label { Threshold, Thresholds }
 
@@ -25,7 +26,7 @@ JurisdictionRow is csv.Csv
 pub fn read_cellar(text: Str) -> Cellar {
   var cellar = Map<Text, Lot>()
   each_row<LotRow>(text, (row, line) => {
-    if row.lot.is_empty() { fail Problem { line, message: "the lot has no name" } }
+    if row.lot.is_blank() { fail Problem { line, message: "the lot has no name" } }
     if cellar.has(row.lot) {
       fail Problem { line, message: "lot {row.lot} is listed twice" }
     }
@@ -46,7 +47,7 @@ pub fn read_jurisdictions(text: Str) -> Map<Text, Thresholds> {
   var jurisdictions = Map<Text, Thresholds>()
   each_row<JurisdictionRow>(text, (row, line) => {
     name = row.jurisdiction
-    if name.is_empty() {
+    if name.is_blank() {
       fail Problem { line, message: "the jurisdiction has no name" }
     }
 
@@ -70,9 +71,7 @@ fn each_row<Row: csv.Csv + Owned>(text: Str, handle: fn(Row, Int) fails Problem)
   separator = find_separator(text, wanted)
   tidy = tidied(text, separator, wanted)
   var reader = csv.named_reader(tidy, separator)
-  while reader.next() {
-    handle(reader.decode<Row>(csv.RecordOptions { trim_cells: true }), reader.line)
-  }
+  while reader.next() { handle(reader.decode<Row>(), reader.line) }
 }
 
 const separators: List<csv.Separator> = [',', ';', '\t', '|']
@@ -101,13 +100,16 @@ fn read_header(text: Str, separator: csv.Separator) -> List<Text> {
 fn is_empty_row(cells: [Text]) -> Bool { cells.all(cell => cell.is_blank()) }
 
 // Leaves out the empty rows that spreadsheets save, which a named reader would take for the header
-// or refuse for their length, and tidies the header. Each row stays on its line, for the errors.
+// or refuse for their length, trims the cells and tidies the header. Each row stays on its line,
+// for the errors.
 fn tidied(text: Str, separator: csv.Separator, wanted: [Text]) -> Text {
   var reader = csv.reader(text, separator), writer = csv.Writer.for_programs(separator, :lf)
   var tidy = "", line = 1
   while reader.next() {
     if is_empty_row(reader.row) { continue }
-    writer.write_row(if tidy.is_empty() { column_names(reader.row, wanted) } else { reader.row })
+    writer.write_row(
+      if tidy.is_empty() { column_names(reader.row, wanted) } else { trimmed(reader.row) }
+    )
     written = "\n".repeat(reader.line - line) + writer.take_text()
     tidy += written
     line += written.count("\n")
@@ -116,11 +118,14 @@ fn tidied(text: Str, separator: csv.Separator, wanted: [Text]) -> Text {
   tidy
 }
 
+// csv's own `trim_cells` leaves no-break spaces, which pasted text often has.
+fn trimmed(cells: [Text]) -> List<Text> { cells.map(cell => Text(unicode.trim(cell))) }
+
 // A named reader refuses a name that's repeated, so a repeat that isn't wanted loses its name.
 fn column_names(header: [Text], wanted: [Text]) -> List<Text> {
   var seen = Set<Text>()
-  header.map(cell => {
-    name = cell.trim().lower_ascii()
+  trimmed(header).map(cell => {
+    name = cell.lower_ascii()
     if seen.add(name) or wanted.has(name) { name } else { "" }
   })
 }
@@ -131,7 +136,7 @@ fn optional_name(cell: Str) -> Name? {
 }
 
 fn read_vintage(cell: Str, line: Int) -> Year? {
-  if cell.is_empty() or cell.equals_no_case_ascii("NV") { return none }
+  if cell.is_blank() or cell.equals_no_case_ascii("NV") { return none }
   if cell.to_int() is some(number) and Year.of(number) is some(year) { return year }
   fail Problem { line, message: "the vintage must be a year, NV or blank" }
 }
