@@ -140,6 +140,15 @@ test "a bad file of lots is named, and exits with 2" with scenarios {
   })
 }
 
+test "a file that isn't a list of lots is blamed, and the trial isn't" with scenarios {
+  with_tool(() => {
+    write_file("lots.csv", each("", "A,2000,Syrah,2024,Napa"))
+    outcome = make(10, "A=100")
+    expect outcome.exit_code == 2
+    expect outcome.stderr.starts_with("blend: lots.csv: lot: there's no column with this name")
+  })
+}
+
 test "a bad or empty file of jurisdictions is named, and exits with 2" with scenarios {
   with_tool(() => {
     write_file("places.csv", jurisdictions_header)
