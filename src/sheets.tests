@@ -145,6 +145,36 @@ test "a missing column or a stray comma is refused" {
   expect lots("T1,1,200,,,") fails csv.ParseError { line: 2, kind: :wrong_cell_count }
 }
 
+// A sheet of `columns`, with `lost` renamed and every cell set to 1.
+fn sheet_without(lost: Str, columns: [Str], empty_rows: Int, rows: Int) -> Text {
+  header = columns.map(name => Text(if name == lost { "other" } else { name })).join(",")
+  "\n".repeat(empty_rows) + header + "\n{columns.map(_ => Text("1")).join(",")}".repeat(rows)
+}
+
+test "any missing column of lots is reported at the header, however many rows there are" {
+  columns = ["lot", "liters", "varietal", "vintage", "region"]
+  lost = columns[each(0..5)]
+  empty_rows = each(0..3)
+  expect read_cellar(sheet_without(lost, columns, empty_rows, each(0..3))) fails csv.RecordError {
+    column,
+    line,
+    ..,
+  }
+    and column == lost
+    and line == empty_rows + 1
+}
+
+test "so is any missing column of jurisdictions" {
+  columns = ["jurisdiction", "varietal", "vintage", "region"]
+  lost = columns[each(0..4)]
+  empty_rows = each(0..3)
+  expect read_jurisdictions(
+    sheet_without(lost, columns, empty_rows, each(0..3))
+  ) fails csv.RecordError { column, line, .. }
+    and column == lost
+    and line == empty_rows + 1
+}
+
 test "each jurisdiction has its own thresholds" {
   found = jurisdictions("North,75,95,85\nSouth,66.67,0.01,100")
   expect found.keys() == ["North", "South"]
