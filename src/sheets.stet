@@ -71,6 +71,17 @@ fn each_row<Row: csv.Csv + Owned>(text: Str, handle: fn(Row, Int) fails Problem)
   separator = find_separator(text, wanted)
   tidy = tidied(text, separator, wanted)
   var reader = csv.named_reader(tidy, separator)
+
+  // Decoding a row would find this too, but there may be no rows.
+  if wanted.first_where(name => not reader.names.has(name)) is some(column) {
+    fail csv.RecordError {
+      column,
+      line: reader.line,
+      message: "there's no column with this name",
+      hint: "the header needs {wanted.join(", ")}",
+    }
+  }
+
   while reader.next() { handle(reader.decode<Row>(), reader.line) }
 }
 
