@@ -1,0 +1,16 @@
+#!/bin/sh
+# Adds the library to a new project, as README.md says to, and runs the demo there.
+set -eu
+
+library=$(cd "$(dirname "$0")/.." && pwd)
+scratch=$(mktemp -d)
+trap 'rm -rf "$scratch"' EXIT
+cd "$scratch"
+
+stet new . tool empty
+stet add "$library" winery/blend
+sed -E -e 's#^import (/src/)?blend#import winery/blend#' \
+  -e 's#^import (/src/)?(cellar|label)#import winery/blend/\2#' \
+  "$library/example/demo.stet" > src/main.stet
+stet run > printed
+printf 'draw 776 L from T1\ndraw 225 L from T2\nSyrah passes, margin 25 L\n' | diff - printed
