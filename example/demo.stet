@@ -1,7 +1,7 @@
 // Uses the library without the command: scales one trial, and checks one claim.
-import /src/blend { Trial, scale }
-import /src/cellar { Cellar, Lot, Name }
-import /src/label { Thresholds, judge }
+import blend { Trial, scale }
+import cellar { Cellar, Lot, Name }
+import label { Thresholds, judge }
 
 fn main() {
   cellar: Cellar = Map.of_pairs([

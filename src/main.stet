@@ -5,11 +5,11 @@ must only panic explicitly
 import cli
 import io
 import system
-import ./blend { Trial, Volume, scale }
-import ./cellar { Cellar, Percent, Percentage }
-import ./label
+import blend { Trial, Volume, scale }
+import cellar { Cellar, Percent, Percentage }
+import label
 import ./report
-import ./sheets
+import sheets
 
 // Scales a trial to a production blend, and checks what its label may claim.
 data Options {

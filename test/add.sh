@@ -9,8 +9,8 @@ cd "$scratch"
 
 stet new . tool empty
 stet add "$library" winery/blend
-sed -E -e 's#^import (/src/)?blend#import winery/blend#' \
-  -e 's#^import (/src/)?(cellar|label)#import winery/blend/\2#' \
+sed -E -e 's#^import blend#import winery/blend#' \
+  -e 's#^import (cellar|label)#import winery/blend/\1#' \
   "$library/example/demo.stet" > src/main.stet
 stet run > printed
 printf 'draw 776 L from T1\ndraw 225 L from T2\nSyrah passes, margin 25 L\n' | diff - printed
