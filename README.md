@@ -4,8 +4,8 @@ Scales a bench trial to a production blend in whole liters, says how much to dra
 
 ## The command
 
-    stet build
-    tmp/main --lots example/lots.csv --jurisdictions example/jurisdictions.csv \
+    stet build src/blend/main.stet -o tmp/blend
+    tmp/blend --lots example/lots.csv --jurisdictions example/jurisdictions.csv \
       --liters 5001 --remainder T1 T1=68.5 T2=10 T3=16.25 T4=5.25
 
 That prints this, and then a table for the other jurisdiction:
@@ -38,7 +38,9 @@ It exits with 0 if the blend can be made, even if some claims fail, with 1 if it
 
 ## The library
 
-`blend.scale` makes a `Blend` or fails with a `Refusal`. `label.judge` checks one claim, and `label.judge_all` checks all that the blend's lots suggest. src/sheets.stet reads the two kinds of CSV. None of them does any input or output. [example/demo.stet](example/demo.stet) is a short program to start from.
+In your own project, run `stet add DIR winery/blend`, where DIR is this folder. Then import `winery/blend`, `winery/blend/cellar`, `winery/blend/label` or `winery/blend/sheets`.
+
+`blend.scale` makes a `Blend` or fails with a `Refusal`. `label.judge` checks one claim, and `label.judge_all` checks all that the blend's lots suggest. `sheets.read_cellar` and `sheets.read_jurisdictions` read the two kinds of CSV. None of them does any input or output. [example/demo.stet](example/demo.stet) is a short program to start from.
 
 ## What's proved
 

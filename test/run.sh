@@ -3,6 +3,10 @@
 # scaled to the largest volume. Then it asks for the same blend from tanks that are all short.
 set -eu
 
+scratch=$(mktemp -d)
+trap 'rm -rf "$scratch"' EXIT
+cd "$scratch"
+
 awk 'BEGIN {
   print "lot,liters,varietal,vintage,region"
   for (i = 1; i <= 10000; i++) print "T" i ",9223372036854775807,Grape " i "," i ",Region " i

@@ -1,9 +1,9 @@
 // Words the library's answers for a person.
-import printf
-import unicode
 import blend { Blend, Refusal, Trial }
 import cellar { Percentage }
 import label { LabelClaim, Verdict }
+import printf
+import unicode
 
 pub fn draws(blend: Blend, trial: Trial) -> Text {
   var rows: List<List<Text>> = [["Lot", "Trial", "Draw", "Left in tank"]]

@@ -1,4 +1,6 @@
 // The tank lots that a blend is drawn from, and the units that they're measured in.
+pub module
+
 import unicode
 
 pub type Liters = Int where it >= 0

@@ -1,4 +1,6 @@
 // Reads the lots and the jurisdictions from CSV. Columns are found by name, and others are ignored.
+pub module
+
 import csv
 import unicode
 import ./cellar { Cellar, Liters, Lot, Name, Year }
@@ -23,7 +25,7 @@ data JurisdictionRow {
 
 JurisdictionRow is csv.Csv
 
-pub fn read_cellar(text: Str) -> Cellar {
+pub fn read_cellar(text: Str) -> Cellar fails Problem | csv.ParseError | csv.RecordError {
   var cellar = Map<Text, Lot>()
   each_row<LotRow>(text, (row, line) => {
     if row.lot.is_blank() { fail Problem { line, message: "the lot has no name" } }
@@ -43,7 +45,8 @@ pub fn read_cellar(text: Str) -> Cellar {
 }
 
 // Returns each jurisdiction's thresholds, by its name.
-pub fn read_jurisdictions(text: Str) -> Map<Text, Thresholds> {
+pub fn read_jurisdictions(text: Str) -> Map<Text, Thresholds>
+    fails Problem | csv.ParseError | csv.RecordError {
   var jurisdictions = Map<Text, Thresholds>()
   each_row<JurisdictionRow>(text, (row, line) => {
     name = row.jurisdiction

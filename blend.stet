@@ -1,4 +1,7 @@
 // Scales a bench trial to a production blend, in whole liters.
+pub module
+
+must be proved
 must only panic explicitly
 
 import maps

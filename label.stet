@@ -1,4 +1,7 @@
 // Checks what the label of a blend may claim.
+pub module
+
+must be proved
 must only panic explicitly
 
 import maps

@@ -2,14 +2,14 @@
 must be proved
 must only panic explicitly
 
-import cli
-import io
-import system
 import blend { Trial, Volume, scale }
 import cellar { Cellar, Percent, Percentage }
+import cli
+import io
 import label
-import ./report
 import sheets
+import system
+import ./report
 
 // Scales a trial to a production blend, and checks what its label may claim.
 data Options {
