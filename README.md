@@ -30,7 +30,7 @@ FAIL    region Sonoma Valley          9.99%      85%     500 L  4,251 L  -3,751 
 ```
 
 - **Lots** are a CSV with the columns lot, liters (whole), varietal, vintage and region. Leave a cell blank if it's mixed or unknown, or write NV for the vintage.
-- **Jurisdictions** are a CSV with the columns jurisdiction, varietal, vintage and region, which give the minimum percentage for each kind of claim. No law is built in, and the example's numbers are only an illustration.
+- **Jurisdictions** are a CSV with the columns jurisdiction, varietal, vintage and region, which give the minimum percentage for each kind of claim. Write 75 for 75%, and not 0.75. No law is built in, and the example's numbers are only an illustration.
 - **The trial** is each `LOT=PERCENT`. Percentages have at most two decimal places, and add up to 100. Each draw is rounded down, and the `--remainder` lot also gives the liters that this leaves over.
 - **Claims** are judged on the liters drawn, so rounding can fail a trial that sits exactly on a threshold. The margin is the matching liters minus those needed.
 
@@ -60,6 +60,6 @@ The proofs start from lots, a trial and thresholds that have already been read, 
 
 Only tested:
 
-- **Reading** the files and arguments, and which spellings get the same key. The tests vary a file's layout, and damage it.
+- **Reading** the files and arguments, and which spellings get the same key. The tests vary a file's layout, damage it, and try every Unicode character in a name.
 - **Printing,** which includes the liters left in each tank, the order of the claims, which spelling is shown, and that each jurisdiction gets its own thresholds. Every cell that the command prints is compared with a slow model, on generated trials of up to five lots and three jurisdictions, at any volume, with blank cells and several spellings. So are its messages about short tanks.
 - **Size.** A script runs a trial of 10,000 lots at the largest volume, from tanks that are full and from tanks that are short.
